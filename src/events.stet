@@ -24,3 +24,17 @@ pub Event is Shown {
 pub fn Event.days_until(self, other: Event) -> Int { other.day() - @day() }
 
 pub fn Event.day(self) -> time.DayNumber { @date.day_number() }
+
+pub fn Event.is_check(self) -> Bool { @what is :pregnant | :open }
+
+// Notes have no time of day, so events on one day take the order in which they could happen.
+pub fn Event.order(self) -> Int {
+  within_day = match @what {
+    :calved => 0
+    :pregnant | :open => 1
+    :bred(_) => 2
+    :moved(_) => 3
+  }
+
+  @day() * 4 + within_day
+}
