@@ -1,7 +1,5 @@
 import ./events { What }
-import ./samples { on }
-
-const atlas: What = :bred("atlas")
+import ./samples { atlas, on }
 
 // Expects that `second` is possible this many days after `first`, and not a day sooner.
 fn expect_possible_after(first: What, days: Int, second: What) {
