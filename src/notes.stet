@@ -16,6 +16,13 @@ pub Place is Shown {
 
 pub data Note { cow: Text, event: Event, mark: Mark, place: Place }
 
+pub fn Note.author(self) -> Text { @place.file.cut_last('.').0 }
+
+// Hidden files are left out, since editors and phones keep their own data in them.
+pub fn is_notes_file(name: Str) -> Bool {
+  name.lower_ascii().ends_with(".txt") and not name.starts_with(".")
+}
+
 pub table Mistake | advice: Str {
   not_utf8        | "Save the file as UTF-8 text."
   bad_date        | "Begin with a real date, as in 2027-01-05."
@@ -27,6 +34,8 @@ pub data Unreadable { place: Place, mistake: Mistake }
 
 // Everyone's notes together.
 pub data Notebook { by_cow: Map<Text, List<Note>> = Map(), unreadable: List<Unreadable> = [] }
+
+pub fn Notebook.about(self, cow: Str) -> [Note] { @by_cow.get(cow) else [] }
 
 const byte_order_mark: [u8; 3] = [0xef, 0xbb, 0xbf]
 

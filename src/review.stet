@@ -127,15 +127,17 @@ fn without_unexplained(
   limits: Limits,
   edit questions: List<Question>,
 ) -> List<Event> {
-  var accepted = List<Event>()
+  var accepted = List<Event>(), history = copy kept
   loop {
     accepted_before = accepted.size
     var objections = List<Question>()
     for event in agreed {
       if accepted.has(event) { continue }
-      match objection_to(event, kept + accepted, limits) {
-        some(question) => objections.push(question)
-        none => accepted.push(event)
+      if objection_to(event, history, limits) is some(question) {
+        objections.push(question)
+      } else {
+        accepted.push(event)
+        history.push(event)
       }
     }
 

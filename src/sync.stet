@@ -1,0 +1,73 @@
+// Brings the servers up to date with the notes, each cow by herself. Nothing is kept between runs:
+// each one reads what the servers have, and sends what's missing.
+import error
+import tasks
+import time { Date }
+import ./events { Event }
+import ./farm { Farm }
+import ./notes { Note, Notebook }
+import ./register { Entry, Register }
+import ./review { Question, Review }
+
+pub data Sync { register: Register, farm: Farm, today: Date }
+
+// `failures` says what couldn't be done, which the next run tries again.
+pub data CowOutcome { cow: Text, questions: List<Question> = [], failures: List<Text> = [] }
+
+const cows_at_once = 16
+
+// How often to start a cow again because someone else changed her records meanwhile.
+const max_rounds = 10
+
+pub fn Sync.herd(self, notebook: Notebook) -> List<CowOutcome> {
+  tasks.map(notebook.by_cow.keys(), max_tasks: cows_at_once, cow => @cow(cow, notebook.about(cow)))
+}
+
+// This can't fail, so one cow's trouble never cancels the others' tasks.
+fn Sync.cow(self, cow: Str, notes: [Note]) -> CowOutcome {
+  var outcome = CowOutcome { cow }
+  @update_register(cow, notes, edit outcome.questions) catch e {
+    outcome.failures.push("cow {cow}: herd register: {e.operator_message()}")
+  }
+
+  outcome
+}
+
+fn Sync.update_register(self, cow: Str, notes: [Note], edit questions: List<Question>) {
+  for _ in 0..max_rounds {
+    entries = @register.entries(cow)
+    reviewed = review.review(register.replay(entries), notes, @farm.limits, @today)
+    questions = reviewed.questions
+    if @append_all(cow, entries.size, new_entries(reviewed, notes)) { return }
+  }
+
+  fail error.other("her records kept changing")
+}
+
+// Returns false if the register has gained an entry since it had `known_count` of them.
+fn Sync.append_all(self, cow: Str, known_count: Size, entries: [Entry]) -> Bool {
+  for at, entry in entries {
+    if @register.append(cow, known_count + at + 1, entry) is :outdated { return false }
+  }
+
+  true
+}
+
+// Withdrawals go first, so that a calving and its correction never stand side by side.
+fn new_entries(reviewed: Review, notes: [Note]) -> List<Entry> {
+  strikes = notes.filter(note => note.mark is :wrong)
+  reviewed.to_withdraw.map(event => Entry {
+    action: :withdraw,
+    event,
+    noted_by: authors(strikes, event),
+  })
+    + reviewed.to_record.map(event => Entry {
+      action: :record,
+      event,
+      noted_by: authors(notes, event),
+    })
+}
+
+fn authors(notes: [Note], event: Event) -> List<Text> {
+  Set.of(notes.filter(note => note.event == event).map(note => note.author())).keys()
+}
