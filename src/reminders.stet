@@ -1,0 +1,78 @@
+// Works out which reminders a cow's history calls for.
+import json { Json }
+import time { Date }
+import ./events { Event }
+import ./farm { Days, Farm, Interval, Limits, Trigger }
+import ./sequences { ends_pregnancy, is_check_of }
+
+// Why there's a reminder: it's due `days` after the calving, breeding or open check on `date`.
+pub data Source { after: Trigger, date: Date, days: Days }
+pub Source is Json
+
+pub data Reminder { job: Text, due: Date, source: Source }
+
+pub data PastTheCalendar { date: Date }
+
+pub PastTheCalendar is Shown {
+  fn text(self) -> Text {
+    "a reminder counted from {@date} would be due after the year 9999"
+  }
+}
+
+pub fn wanted(history: [Event], intervals: Farm) -> List<Reminder> {
+  var found = List<Reminder>()
+  for interval in intervals.reminders {
+    start = current(interval.after, history, intervals.limits) else continue
+    if is_ended(interval, start, history, intervals.limits) { continue }
+
+    due = start.date.plus_days(interval.days) else fail PastTheCalendar { date: start.date }
+    source = Source { after: interval.after, date: start.date, days: interval.days }
+    found.push(Reminder { job: interval.job, due, source })
+  }
+
+  found
+}
+
+pub fn is_trigger(event: Event, trigger: Trigger) -> Bool {
+  match trigger {
+    :calving => event.what is :calved
+    :breeding => event.what is :bred(_)
+    :open_check => event.what is :open
+  }
+}
+
+// Returns the cow's latest event of this kind, unless she has moved on from it.
+fn current(trigger: Trigger, history: [Event], limits: Limits) -> Event? {
+  match trigger {
+    :calving => latest(:calving, history)
+    :breeding => current_breeding(history, limits)
+    :open_check => {
+      check = try latest(:open_check, history)
+      is_last = history.all(other => other.what is :moved(_) or other.order() <= check.order())
+      if is_last and current_breeding(history, limits) is none { check } else { none }
+    }
+  }
+}
+
+fn current_breeding(history: [Event], limits: Limits) -> Event? {
+  breeding = try latest(:breeding, history)
+  if history.any(other => ends_pregnancy(breeding, other, limits)) { none } else { breeding }
+}
+
+fn latest(trigger: Trigger, history: [Event]) -> Event? {
+  history.filter(event => is_trigger(event, trigger)).max_by(event => event.day())
+}
+
+fn is_ended(interval: Interval, start: Event, history: [Event], limits: Limits) -> Bool {
+  match interval.until {
+    none => false
+    some(:breeding) =>
+      history.any(other => other.what is :bred(_) and other.order() > start.order())
+    some(:check) => history.any(other => is_check_of(start, other, limits))
+  }
+}
+
+pub fn current_pen(history: [Event]) -> Text? {
+  moves = history.filter(event => event.what is :moved(_))
+  if moves.max_by(event => event.day())?.what is some(:moved(pen)) { pen } else { none }
+}
