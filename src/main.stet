@@ -8,13 +8,15 @@ import settings
 import system
 import web { Http }
 import zone
+import ./chore_server
 import ./farm { Farm }
 import ./notes { Notebook }
 import ./register
 import ./report
 import ./sync { Sync }
 
-// Sends the barn notes in FOLDER to the herd register. Set REGISTER_URL and REGISTER_TOKEN first.
+// Sends the barn notes in FOLDER to the herd register, and updates the reminders on the chore
+// server. Set REGISTER_URL, REGISTER_TOKEN, CHORES_URL and CHORES_TOKEN first.
 data Options { folder: cli.File }
 
 Options is cli.Cli { folder as "FOLDER" }
@@ -29,6 +31,7 @@ table Exit      | code: u8 {
 fn prepare(folder: Path) -> Sync {
   Sync {
     register: register.from_env(),
+    chore_server: chore_server.from_env(),
     farm: settings.json_file<Farm>("{folder}/farm.json"),
     today: zone.local(system.time_zone()).to_local(Clock.now()).date,
   }

@@ -3,13 +3,19 @@ import server/scenarios {
   Behavior, CommandResult, Peers, checkpoint, peer_address, remove_file, run_command, set_peer,
   set_peer_behavior, write_file,
 }
+import ./chores { Status }
 import ./fake_servers { FakeServers }
 import ./samples
 
 with scenarios, Peers = FakeServers {}
 
 fn with_barn(ann: Str = "", ben: Str = "", scene: fn()) {
-  variables: [Str] = ["REGISTER_URL={peer_address("register")}", "REGISTER_TOKEN=register-token"]
+  variables: [Str] = [
+    "REGISTER_URL={peer_address("register")}",
+    "REGISTER_TOKEN=register-token",
+    "CHORES_URL={peer_address("chores")}",
+    "CHORES_TOKEN=chores-token",
+  ]
   scenarios.run(
     main,
     autostart: false,
@@ -23,6 +29,32 @@ fn barn() -> CommandResult { run_command("notes") }
 
 fn entries_of(cow: Str) -> List<Text> {
   (Peers.entries.get(cow) else []).map(entry => "{entry.action} {entry.event}")
+}
+
+fn chores_of(cow: Str, status: Status) -> List<Text> {
+  matching = (Peers.chores.get(cow) else []).filter(chore => chore.status == status)
+  matching.map(chore => "{chore.due} {chore.job}").sorted()
+}
+
+const bred_in_january = "2027-01-30 187 bred to Atlas\n"
+const bred_in_february = "2027-02-21 187 bred to Zeus\n"
+
+const january_chores: List<Text> = [
+  "2027-02-20 watch for return to heat",
+  "2027-03-03 pregnancy check",
+  "2027-09-07 dry off",
+  "2027-10-23 move to the calving pen",
+]
+
+const february_chores: List<Text> = [
+  "2027-03-14 watch for return to heat",
+  "2027-03-25 pregnancy check",
+  "2027-09-29 dry off",
+  "2027-11-14 move to the calving pen",
+]
+
+fn complete(job: Str) {
+  Peers.change_by_hand("187", job, chore => chore.status = :done)
 }
 
 test "a calving is registered once, however many people note it and however late" {
@@ -99,5 +131,82 @@ test "nothing is sent if the settings are wrong" {
     run = barn()
     expect run.exit_code == 2 and run.stderr.contains("limts")
     expect Peers.entries.is_empty()
+  })
+}
+
+test "a new breeding cancels the unfinished reminders, and the completed one stays" {
+  with_barn(ann: bred_in_january, () => {
+    expect barn().exit_code == 0
+    expect chores_of("187", :open) == january_chores
+    complete("watch for return to heat")
+
+    write_file("notes/ben.txt", bred_in_february)
+    expect barn().exit_code == 0
+    expect chores_of("187", :done) == january_chores[..1]
+    expect chores_of("187", :canceled) == january_chores[1..]
+    expect chores_of("187", :open) == february_chores
+
+    // It turns out to have been another cow.
+    write_file("notes/ben.txt", "wrong {bred_in_february}")
+    expect barn().exit_code == 0
+    expect chores_of("187", :done) == january_chores[..1]
+    expect chores_of("187", :open) == january_chores[1..]
+  })
+}
+
+test "a late note of an earlier breeding leaves the reminders alone" {
+  with_barn(ben: bred_in_february, () => {
+    expect barn().exit_code == 0
+    write_file("notes/ann.txt", bred_in_january)
+    expect barn().exit_code == 0
+    expect entries_of("187").size == 2
+    expect chores_of("187", :open) == february_chores and chores_of("187", :canceled) == []
+  })
+}
+
+test "a corrected date moves the unfinished reminders" {
+  with_barn(ann: "2027-01-27 187 bred to Atlas", () => {
+    expect barn().exit_code == 0
+    complete("watch for return to heat")
+
+    write_file("notes/ben.txt", "wrong 2027-01-27 187 bred to Atlas\n{bred_in_january}")
+    expect barn().exit_code == 0
+    expect chores_of("187", :done) == ["2027-02-17 watch for return to heat"]
+    expect chores_of("187", :open) == january_chores[1..] and chores_of("187", :canceled) == []
+  })
+}
+
+test "a restored breeding gets its reminders back" {
+  with_barn(() => {
+    for mark in ["", "wrong", "restore"] {
+      write_file("notes/ann.txt", "{mark} {bred_in_january}")
+      expect barn().exit_code == 0
+    }
+
+    expect chores_of("187", :open) == january_chores
+  })
+}
+
+test "a chore that's completed just as it's being canceled stays completed" {
+  with_barn(ann: bred_in_january, () => {
+    expect barn().exit_code == 0
+    write_file("notes/ben.txt", bred_in_february)
+    Peers.about_to_finish = "pregnancy check"
+    expect barn().exit_code == 0
+    expect chores_of("187", :done) == ["2027-03-03 pregnancy check"]
+    expect chores_of("187", :open) == february_chores
+  })
+}
+
+test "a chore that a person dismissed or put off stays that way when the cow moves" {
+  with_barn(ann: bred_in_january, () => {
+    expect barn().exit_code == 0
+    Peers.change_by_hand("187", "watch for return to heat", chore => chore.status = :canceled)
+    Peers.change_by_hand("187", "pregnancy check", chore => chore.due = samples.day(8))
+
+    write_file("notes/ben.txt", "2027-03-01 187 moved to north")
+    expect barn().exit_code == 0
+    expect chores_of("187", :open) == ["2027-03-09 pregnancy check"] + january_chores[2..]
+    expect Peers.chores["187"].count(chore => chore.pen == "north") == 3
   })
 }

@@ -3,13 +3,16 @@
 import error
 import tasks
 import time { Date }
+import ./chore_server { ChoreServer }
+import ./chores
 import ./events { Event }
 import ./farm { Farm }
 import ./notes { Note, Notebook }
 import ./register { Entry, Register }
+import ./reminders
 import ./review { Question, Review }
 
-pub data Sync { register: Register, farm: Farm, today: Date }
+pub data Sync { register: Register, chore_server: ChoreServer, farm: Farm, today: Date }
 
 // `failures` says what couldn't be done, which the next run tries again.
 pub data CowOutcome { cow: Text, questions: List<Question> = [], failures: List<Text> = [] }
@@ -28,6 +31,11 @@ fn Sync.cow(self, cow: Str, notes: [Note]) -> CowOutcome {
   var outcome = CowOutcome { cow }
   @update_register(cow, notes, edit outcome.questions) catch e {
     outcome.failures.push("cow {cow}: herd register: {e.operator_message()}")
+  }
+
+  // Even after that failure, the reminders should follow whatever did reach the register.
+  @update_chores(cow) catch e {
+    outcome.failures.push("cow {cow}: reminders: {e.operator_message()}")
   }
 
   outcome
@@ -70,4 +78,20 @@ fn new_entries(reviewed: Review, notes: [Note]) -> List<Entry> {
 
 fn authors(notes: [Note], event: Event) -> List<Text> {
   Set.of(notes.filter(note => note.event == event).map(note => note.author())).keys()
+}
+
+// This only ends once a fresh look finds nothing to change, because another run may register a
+// breeding while this one is still writing reminders for the previous one.
+fn Sync.update_chores(self, cow: Str) {
+  for _ in 0..max_rounds {
+    // The chores are read first, so that none of them comes from a newer history than this one.
+    known = @chore_server.chores(cow)
+    history = register.replay(@register.entries(cow)).standing
+    wanted = reminders.wanted(history, @farm) catch e { fail error.other("{e}") }
+    changes = chores.plan(known, wanted, history, @farm.limits)
+    if changes.is_empty() { return }
+    @chore_server.apply(cow, reminders.current_pen(history), known, changes)
+  }
+
+  fail error.other("her chores kept changing")
 }
