@@ -16,6 +16,8 @@ pub fn from_env() -> ChoreServer {
   ChoreServer { api: service.with_retries(web.from_env(url: "CHORES_URL", bearer: "CHORES_TOKEN")) }
 }
 
+pub fn ChoreServer.cows(self) -> List<Text> { service.list_cows(@api) }
+
 pub fn ChoreServer.chores(self, cow: Str) -> List<Chore> {
   @api.get_json<List<Chore>>("/cows/{cow}/chores")
 }

@@ -19,10 +19,12 @@ pub FakeServers is Peers {
   fn respond(edit self, request: PeerRequest) -> FakeResponse {
     expect request.header("authorization") == "Bearer {request.peer}-token"
     match (request.peer, request.route) {
+      ("register", ["GET", "cows"]) => FakeResponse { body: json.encode(@entries.keys()) }
       ("register", ["GET", "cows", cow, "entries"]) => FakeResponse {
         body: json.encode(@entries.get(cow) else []),
       }
       ("register", ["PUT", "cows", cow, "entries", number]) => @put_entry(cow, number, request)
+      ("chores", ["GET", "cows"]) => FakeResponse { body: json.encode(@chores.keys()) }
       ("chores", ["GET", "cows", cow, "chores"]) => FakeResponse {
         body: json.encode(@chores.get(cow) else []),
       }

@@ -15,8 +15,8 @@ import ./register
 import ./report
 import ./sync { Sync }
 
-// Sends the barn notes in FOLDER to the herd register, and updates the reminders on the chore
-// server. Set REGISTER_URL, REGISTER_TOKEN, CHORES_URL and CHORES_TOKEN first.
+// Sends the barn notes in FOLDER to the herd register, updates the reminders on the chore server,
+// and prints today's jobs. Set REGISTER_URL, REGISTER_TOKEN, CHORES_URL and CHORES_TOKEN first.
 data Options { folder: cli.File }
 
 Options is cli.Cli { folder as "FOLDER" }
@@ -62,9 +62,9 @@ fn main() -> u8 {
   }
 
   // Failed calls are reported below, by cow, so the client needn't log them too.
-  outcomes = with Http = client.new_pool(quiet: true) { run.herd(notebook) }
-  for outcome in outcomes { failures.extend(outcome.failures) }
-  io.write_stdout(report.page(outcomes, notebook)) catch e { failures.push("output was lost: {e}") }
+  outcomes = with Http = client.new_pool(quiet: true) { run.herd(notebook, edit failures) }
+  page = report.page(run.today, outcomes, notebook, is_complete: failures.is_empty())
+  io.write_stdout(page) catch e { failures.push("output was lost: {e}") }
 
   for failure in failures { _ = complain(:unfinished, failure) }
   if not failures.is_empty() {

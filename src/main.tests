@@ -1,7 +1,7 @@
 // These tests run the real main against fake servers. Each begins on the morning of 2027-03-01.
 import server/scenarios {
-  Behavior, CommandResult, Peers, checkpoint, peer_address, remove_file, run_command, set_peer,
-  set_peer_behavior, write_file,
+  Behavior, CommandResult, PeerResponse, Peers, checkpoint, peer_address, remove_file, run_command,
+  set_peer, set_peer_behavior, write_file,
 }
 import ./chores { Status }
 import ./fake_servers { FakeServers }
@@ -105,7 +105,7 @@ test "a file that goes missing withdraws nothing" {
 test "bad notes and failed calls for other cows don't hold a cow up" {
   ann = "2027-02-26 1 calved\n2027-02-26 2 calfed\n2027-02-26 3 open\n2027-02-26 4 calved"
   with_barn(ann, ben: "2027-02-26 3 pregnant", () => {
-    response = each(:status(404), :status(500), :stall, :drop, scenarios.PeerResponse.ok)
+    response = each(:status(404), :status(500), :stall, :drop, PeerResponse.ok)
     set_peer_behavior("register", Behavior { path: "/cows/1/", response, body: "<html>" })
     run = barn()
     expect run.exit_code == 3 and run.stderr.starts_with("barn: cow 1: herd register: ")
@@ -208,5 +208,73 @@ test "a chore that a person dismissed or put off stays that way when the cow mov
     expect barn().exit_code == 0
     expect chores_of("187", :open) == ["2027-03-09 pregnancy check"] + january_chores[2..]
     expect Peers.chores["187"].count(chore => chore.pen == "north") == 3
+  })
+}
+
+test "today's jobs are listed by pen, even after the notes are put away" {
+  ann = "2027-02-26 10 calved\n2027-02-25 9 calved\n2027-02-27 8 calved\n2027-02-28 5 open\n"
+  ben = "2027-02-26 10 moved Fresh\n2027-02-26 9 moved fresh\n2027-02-01 187 moved 2\n"
+  page = """
+    Jobs for 2027-03-01
+
+    Pen 2
+      187: watch for return to heat (9 days late)
+
+    Pen fresh
+      9: fresh cow check (1 day late)
+      10: fresh cow check
+
+    No pen noted
+      5: plan to breed again
+
+    """
+  with_barn(ann + bred_in_january, ben, () => {
+    expect barn() == CommandResult { stdout: page }
+    remove_file("notes/ann.txt")
+    remove_file("notes/ben.txt")
+    expect barn() == CommandResult { stdout: page }
+  })
+}
+
+test "a completed job isn't listed" {
+  with_barn(ann: bred_in_january, () => {
+    expect barn().exit_code == 0
+    complete("watch for return to heat")
+    expect barn() == CommandResult { stdout: "Jobs for 2027-03-01\nNothing is due.\n" }
+  })
+}
+
+test "a changed interval moves the reminders of cows with no new notes" {
+  with_barn(ann: bred_in_january, () => {
+    expect barn().exit_code == 0
+    remove_file("notes/ann.txt")
+    write_file("notes/farm.json", samples.farm_json.replace("220", "225"))
+    expect barn().exit_code == 0
+    expect chores_of("187", :open)[2] == "2027-09-12 dry off" and chores_of("187", :canceled) == []
+  })
+}
+
+test "without the register, today's jobs are still listed and no reminder changes" {
+  with_barn(ann: bred_in_january, () => {
+    expect barn().exit_code == 0
+    write_file("notes/ben.txt", bred_in_february)
+    set_peer("register", each(PeerResponse.down, :stall, :status(401)))
+    run = barn()
+    expect run.exit_code == 3 and run.stderr.lines().size == 2
+    expect run.stdout.contains("out of date")
+      and run.stdout.contains("187: watch for return to heat")
+    expect chores_of("187", :open) == january_chores
+  })
+}
+
+test "without the chore server, events are still registered, and reminders catch up later" {
+  with_barn(ann: bred_in_january, () => {
+    set_peer("chores", each(PeerResponse.down, :stall, :status(403), :status(503)))
+    run = barn()
+    expect run.exit_code == 3 and not run.stdout.contains("Nothing is due")
+    expect entries_of("187").size == 1
+
+    set_peer("chores", :ok)
+    expect barn().exit_code == 0 and chores_of("187", :open) == january_chores
   })
 }

@@ -17,6 +17,8 @@ pub fn from_env() -> Register {
   }
 }
 
+pub fn Register.cows(self) -> List<Text> { service.list_cows(@api) }
+
 pub fn Register.entries(self, cow: Str) -> List<Entry> {
   @api.get_json<List<Entry>>("/cows/{cow}/entries")
 }

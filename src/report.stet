@@ -1,18 +1,56 @@
 // The page that the family reads.
 import printf
+import time { Date }
 import ./events { Event }
 import ./notes { Note, Notebook }
 import ./review { Question }
 import ./sync { CowOutcome }
 
-pub fn page(outcomes: [CowOutcome], notebook: Notebook) -> Text {
+pub fn page(today: Date, outcomes: [CowOutcome], notebook: Notebook, is_complete: Bool) -> Text {
   cows = outcomes.sorted_by(outcome => name_order(outcome.cow))
-  lines = question_lines(cows, notebook)
+  jobs = job_lines(cows, today)
+  var lines: List<Text> = ["Jobs for {today}"]
+  if not is_complete {
+    lines.push("Something failed, so this page may be incomplete or out of date.")
+  } else if jobs.is_empty() {
+    lines.push("Nothing is due.")
+  }
+
+  lines.append(jobs)
+  lines.append(question_lines(cows, notebook))
   lines.map(line => "{printf.replace_control_chars(line)}\n").join("")
 }
 
 // Numbers come first, in their own order, so that cow 9 is listed before cow 10.
 fn name_order(name: Str) -> (Int, Text) { (name.to_int() else Int.max_value(), name) }
+
+fn job_lines(cows: [CowOutcome], today: Date) -> List<Text> {
+  var by_pen = Map<Text, List<Text>>(), without_pen = List<Text>()
+  for outcome in cows {
+    due = outcome.chores.filter(chore => chore.status is :open and chore.due <= today)
+    for chore in due.sorted_by(chore => chore.due) {
+      line = "  {outcome.cow}: {chore.job}{lateness(chore.due, today)}"
+      match outcome.pen else chore.pen {
+        some(pen) => by_pen.get_or_insert(pen, []).push(line)
+        none => without_pen.push(line)
+      }
+    }
+  }
+
+  pens = by_pen.keys().sorted_by(pen => name_order(pen))
+  pens.flat_map(pen => section("Pen {pen}", by_pen[pen])) + section("No pen noted", without_pen)
+}
+
+fn lateness(due: Date, today: Date) -> Text {
+  days = time.days_between(due, today)
+  if days == 0 { "" } else { " ({days.with_noun("day", "days")} late)" }
+}
+
+fn section(heading: Str, lines: [Text]) -> List<Text> {
+  if lines.is_empty() { return [] }
+  opening: List<Text> = ["", heading]
+  opening + lines
+}
 
 fn question_lines(cows: [CowOutcome], notebook: Notebook) -> List<Text> {
   var lines = List<Text>()
@@ -26,8 +64,7 @@ fn question_lines(cows: [CowOutcome], notebook: Notebook) -> List<Text> {
     lines.push("  {line.place}: what does this line mean? {line.mistake.advice}")
   }
 
-  if not lines.is_empty() { lines.insert(0, "Questions") }
-  lines
+  section("Questions", lines)
 }
 
 fn wording(question: Question, notes: [Note]) -> Text {

@@ -9,8 +9,21 @@ pub type Condition = is_new | has_version(Int)
 // that got there first may have been an earlier attempt at this one.
 pub type Written = saved | outdated
 
+// `is_outage` means that the server didn't answer or refused our token, so it's no use asking it
+// about each cow. Any other failure may be down to one cow's record.
+pub data ListFailure { reason: Text, is_outage: Bool }
+
 pub fn with_retries(api: web.Client) -> web.Client {
   web.Client { ..api, retry: web.Retry { max_attempts: 3 } }
+}
+
+pub fn list_cows(api: web.Client) -> List<Text> {
+  call = web.Request {}
+  answer = api.send("/cows", call)
+  is_outage = answer.status() is none | some(401 | 403)
+  answer.require_success(call).parse_json<List<Text>>() catch e {
+    fail ListFailure { reason: e.operator_message(), is_outage }
+  }
 }
 
 pub fn put_if(api: web.Client, path: Url, condition: Condition, body: Str) -> Written {

@@ -4,7 +4,7 @@ import error
 import tasks
 import time { Date }
 import ./chore_server { ChoreServer }
-import ./chores
+import ./chores { Chore }
 import ./events { Event }
 import ./farm { Farm }
 import ./notes { Note, Notebook }
@@ -15,27 +15,57 @@ import ./review { Question, Review }
 pub data Sync { register: Register, chore_server: ChoreServer, farm: Farm, today: Date }
 
 // `failures` says what couldn't be done, which the next run tries again.
-pub data CowOutcome { cow: Text, questions: List<Question> = [], failures: List<Text> = [] }
+pub data CowOutcome {
+  cow: Text,
+  pen: Text? = none,
+  chores: List<Chore> = [],
+  questions: List<Question> = [],
+  failures: List<Text> = [],
+}
+
+data Reachable { register: Bool = true, chore_server: Bool = true }
 
 const cows_at_once = 16
 
 // How often to start a cow again because someone else changed her records meanwhile.
 const max_rounds = 10
 
-pub fn Sync.herd(self, notebook: Notebook) -> List<CowOutcome> {
-  tasks.map(notebook.by_cow.keys(), max_tasks: cows_at_once, cow => @cow(cow, notebook.about(cow)))
+// This covers the cows that either server knows too, since their notes may have been put away.
+pub fn Sync.herd(self, notebook: Notebook, edit failures: List<Text>) -> List<CowOutcome> {
+  var cows = Set.of(notebook.by_cow.keys()), reachable = Reachable {}
+  cows.extend(@register.cows()) catch e {
+    failures.push("herd register: {e.reason}")
+    reachable.register = not e.is_outage
+  }
+
+  cows.extend(@chore_server.cows()) catch e {
+    failures.push("chore server: {e.reason}")
+    reachable.chore_server = not e.is_outage
+  }
+
+  outcomes = tasks.map(cows.keys(), max_tasks: cows_at_once, cow => {
+    @cow(cow, notebook.about(cow), reachable)
+  })
+
+  for outcome in outcomes { failures.extend(outcome.failures) }
+  outcomes
 }
 
 // This can't fail, so one cow's trouble never cancels the others' tasks.
-fn Sync.cow(self, cow: Str, notes: [Note]) -> CowOutcome {
+fn Sync.cow(self, cow: Str, notes: [Note], reachable: Reachable) -> CowOutcome {
   var outcome = CowOutcome { cow }
-  @update_register(cow, notes, edit outcome.questions) catch e {
-    outcome.failures.push("cow {cow}: herd register: {e.operator_message()}")
+  if reachable.register {
+    @update_register(cow, notes, edit outcome.questions) catch e {
+      outcome.failures.push("cow {cow}: herd register: {e.operator_message()}")
+    }
   }
 
-  // Even after that failure, the reminders should follow whatever did reach the register.
-  @update_chores(cow) catch e {
-    outcome.failures.push("cow {cow}: reminders: {e.operator_message()}")
+  // Even after that failure, the reminders should follow whatever did reach the register. With no
+  // register at all, today's jobs can still be listed.
+  if reachable.chore_server {
+    @refresh_chores(reachable, edit outcome) catch e {
+      outcome.failures.push("cow {cow}: reminders: {e.operator_message()}")
+    }
   }
 
   outcome
@@ -82,15 +112,19 @@ fn authors(notes: [Note], event: Event) -> List<Text> {
 
 // This only ends once a fresh look finds nothing to change, because another run may register a
 // breeding while this one is still writing reminders for the previous one.
-fn Sync.update_chores(self, cow: Str) {
+fn Sync.refresh_chores(self, reachable: Reachable, edit outcome: CowOutcome) {
+  cow = outcome.cow
   for _ in 0..max_rounds {
     // The chores are read first, so that none of them comes from a newer history than this one.
-    known = @chore_server.chores(cow)
+    outcome.chores = @chore_server.chores(cow)
+    if not reachable.register { return }
+
     history = register.replay(@register.entries(cow)).standing
+    outcome.pen = reminders.current_pen(history)
     wanted = reminders.wanted(history, @farm) catch e { fail error.other("{e}") }
-    changes = chores.plan(known, wanted, history, @farm.limits)
+    changes = chores.plan(outcome.chores, wanted, history, @farm.limits)
     if changes.is_empty() { return }
-    @chore_server.apply(cow, reminders.current_pen(history), known, changes)
+    @chore_server.apply(cow, outcome.pen, outcome.chores, changes)
   }
 
   fail error.other("her chores kept changing")
