@@ -1,11 +1,13 @@
 // These tests run the real main against fake servers. Each begins on the morning of 2027-03-01.
+import tasks
 import server/scenarios {
   Behavior, CommandResult, PeerResponse, Peers, checkpoint, peer_address, remove_file, run_command,
-  set_peer, set_peer_behavior, write_file,
+  set_peer, set_peer_behavior, wait, write_file,
 }
 import ./chores { Status }
+import ./events { Event }
 import ./fake_servers { FakeServers }
-import ./samples
+import ./samples { Drawn }
 
 with scenarios, Peers = FakeServers {}
 
@@ -277,4 +279,139 @@ test "without the chore server, events are still registered, and reminders catch
     set_peer("chores", :ok)
     expect barn().exit_code == 0 and chores_of("187", :open) == january_chores
   })
+}
+
+// ## Failures, and runs at the same time
+
+// Sets up a morning with a new breeding, a completed chore and a corrected calving.
+fn with_busy_morning(story: fn()) {
+  with_barn(ann: "{bred_in_january}2027-02-20 214 calved", () => {
+    expect barn().exit_code == 0
+    complete("watch for return to heat")
+    write_file(
+      "notes/ben.txt",
+      "{bred_in_february}wrong 2027-02-20 214 calved\n2027-02-26 214 calved",
+    )
+    story()
+
+    expect entries_of("187").size == 2 and entries_of("214").size == 3
+    expect chores_of("187", :done) == january_chores[..1]
+    expect chores_of("187", :open) == february_chores
+    expect chores_of("214", :open)
+      == ["2027-03-01 fresh cow check", "2027-04-17 start watching for heat"]
+  })
+}
+
+test "whatever fails, a run either finishes the work or says so, and the next one finishes it" {
+  with_busy_morning(() => {
+    if simulate(() => barn()).exit_code != 0 { expect barn().exit_code == 0 }
+  })
+}
+
+test "three people can run it at once against servers that keep failing" {
+  with_busy_morning(() => {
+    for server in ["register", "chores"] { set_peer(server, :flaky(30)) }
+    _ = simulate(only: [], () => tasks.map_index(3, _ => barn()))
+
+    for server in ["register", "chores"] { set_peer(server, :ok) }
+    expect barn().exit_code == 0
+  })
+}
+
+// A second computer, which has only these notes.
+fn add_laptop(written: Str) {
+  write_file("laptop/farm.json", samples.farm_json)
+  write_file("laptop/ben.txt", written)
+}
+
+test "two computers with different notes register one calving and agree on the reminders" {
+  with_barn(ann: "{bred_in_january}2027-02-26 214 calved", () => {
+    add_laptop("{bred_in_february}2027-02-27 214 calved")
+    runs = simulate(only: [], () => tasks.map(["notes", "laptop"], folder => run_command(folder)))
+    expect runs.all(run => run.exit_code == 0)
+    expect entries_of("214").size == 1 and chores_of("214", :open).size == 2
+    expect chores_of("187", :open) == february_chores
+  })
+}
+
+test "a run that's overtaken by a new breeding leaves none of the old reminders" {
+  with_barn(ann: bred_in_january, () => {
+    add_laptop(bred_in_february)
+    set_peer("chores", :slow(1s))
+    head_start = 700ms * each(0..10)
+    (first, second) = tasks.all(
+      () => barn(),
+      () => {
+        wait(head_start)
+        run_command("laptop")
+      },
+    )
+    expect first.exit_code == 0 and second.exit_code == 0
+    expect chores_of("187", :open) == february_chores
+  })
+}
+
+test "one cow's failing chores don't hold up another's" {
+  with_barn(ann: "2027-02-26 1 calved\n{bred_in_january}", () => {
+    response = each(PeerResponse.stall, :status(500))
+    set_peer_behavior("chores", Behavior { path: "/cows/1/", response })
+    expect barn().exit_code == 3
+    expect entries_of("1").size == 1 and chores_of("187", :open) == january_chores
+  })
+}
+
+test "a file that can't be read is reported, and the other notes are sent" {
+  with_barn(ben: bred_in_january, () => {
+    write_file("notes/a folder.txt/inside", "")
+    run = barn()
+    expect run.exit_code == 3 and run.stderr.contains("a folder.txt")
+    expect entries_of("187").size == 1
+  })
+}
+
+// ## Generated stories
+
+type Step = note(Drawn) | strike(pick: u8) | finish(pick: u8)
+type Story = List<Step> where it.size <= 12
+
+fn line_for(event: Event) -> Text {
+  "{event.date} 187 {"{event}".trim_suffix(" on {event.date}")}\n"
+}
+
+test "after any story, open reminders are the latest breeding's, and a rerun sends nothing" (
+  story: Story,
+) {
+  with_barn(() => {
+    var written = ""
+    for step in story {
+      standing = copy Peers.standing.get("187") else []
+      unfinished = (Peers.chores.get("187") else []).filter(chore => chore.status is :open)
+      match step {
+        :note(drawn) => written += line_for(drawn.event())
+        :strike(pick) if standing.size > 0 =>
+          written += "wrong {line_for(standing[Int(pick) % standing.size])}"
+        :finish(pick) if unfinished.size > 0 =>
+          complete(unfinished[Int(pick) % unfinished.size].job)
+        else => continue
+      }
+
+      write_file("notes/ann.txt", written)
+      expect barn().stderr == ""
+      expect_current_reminders()
+
+      since = checkpoint()
+      expect barn().stderr == "" and since.outgoing_calls("PUT").is_empty()
+    }
+  })
+}
+
+fn expect_current_reminders() {
+  breedings = (Peers.standing.get("187") else []).filter(event => event.what is :bred(_))
+  unfinished = (Peers.chores.get("187") else []).filter(chore => chore.status is :open)
+  for chore in unfinished {
+    expect unfinished.count(other => other.job == chore.job) == 1
+    if chore.source is some(source) and source.after is :breeding {
+      expect breedings.map(event => event.date).max() == source.date
+    }
+  }
 }
