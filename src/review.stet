@@ -19,6 +19,31 @@ pub type Question =
 pub data Review { to_withdraw: List<Event>, to_record: List<Event>, questions: List<Question> }
 
 pub fn review(registered: Registered, notes: [Note], limits: Limits, today: Date) -> Review {
+  // No calving is sent within 150 days of another that's sent, or that stays in the register.
+  claim every event in result.to_record { result.to_record.count(other => other == event) == 1 }
+  claim every event in result.to_record {
+    every other in result.to_record { other == event or not could_be_one_calving(event, other) }
+  }
+
+  claim every event in result.to_record {
+    every known in registered.standing {
+      result.to_withdraw.has(known) or not could_be_one_calving(event, known)
+    }
+  }
+
+  // Nothing is sent unless someone noted it, nobody marked it wrong and its day has come.
+  claim every event in result.to_record { is_vouched_for(event, notes, today) }
+
+  // Events are sent in order of date.
+  claim every at in 1..result.to_record.size {
+    result.to_record[at - 1].date.day_number() <= result.to_record[at].date.day_number()
+  }
+
+  // An event is withdrawn exactly when it's registered and someone marked it wrong.
+  claim every event: Event {
+    result.to_withdraw.has(event) == (registered.standing.has(event) and is_struck(event, notes))
+  }
+
   to_withdraw = registered.standing.filter(event => is_marked(notes, event, :wrong))
   kept = registered.standing.filter(event => not is_marked(notes, event, :wrong))
 
@@ -33,6 +58,18 @@ pub fn review(registered: Registered, notes: [Note], limits: Limits, today: Date
   Review { to_withdraw, to_record, questions }
 }
 
+spec fn could_be_one_calving(a: Event, b: Event) -> Bool {
+  a.what is :calved and b.what is :calved and -150 < a.date.day_number() - b.date.day_number() < 150
+}
+
+spec fn is_struck(event: Event, notes: [Note]) -> Bool {
+  any note in notes { note.event == event and note.mark is :wrong }
+}
+
+spec fn is_vouched_for(event: Event, notes: [Note], today: Date) -> Bool {
+  event.date <= today and not is_struck(event, notes) and any note in notes { note.event == event }
+}
+
 fn is_marked(notes: [Note], event: Event, mark: Mark) -> Bool {
   notes.any(note => note.event == event and note.mark == mark)
 }
@@ -44,6 +81,10 @@ fn noted_events(
   today: Date,
   edit questions: List<Question>,
 ) -> List<Event> {
+  claim every event in result {
+    is_vouched_for(event, notes, today) and not registered.standing.has(event)
+  }
+
   var noted = List<Event>()
   for note in notes {
     event = note.event
@@ -66,6 +107,8 @@ fn noted_events(
 
 // Of several reports of one event, this keeps the earliest, or none if it's registered already.
 fn without_repeats(noted: [Event], kept: [Event], limits: Limits) -> List<Event> {
+  claim every event in result { noted.has(event) }
+
   moves = (kept + noted).filter(event => event.what is :moved(_))
   var distinct = List<Event>()
   for event in noted {
@@ -95,6 +138,15 @@ fn without_contradictions(
   limits: Limits,
   edit questions: List<Question>,
 ) -> List<Event> {
+  claim every event in result { distinct.has(event) }
+  claim every event in result {
+    every known in kept { known == event or not could_be_one_calving(event, known) }
+  }
+
+  claim every event in result {
+    every other in result { other == event or not could_be_one_calving(event, other) }
+  }
+
   var possible = List<Event>()
   for event in distinct {
     if kept.first_where(known => clash(known, event, limits)) is some(known) {
@@ -127,6 +179,10 @@ fn without_unexplained(
   limits: Limits,
   edit questions: List<Question>,
 ) -> List<Event> {
+  claim every event in result {
+    agreed.has(event) and result.count(other => other == event) == 1
+  }
+
   var accepted = List<Event>(), history = copy kept
   loop {
     accepted_before = accepted.size
