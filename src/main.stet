@@ -15,6 +15,9 @@ import ./register
 import ./report
 import ./sync { Sync }
 
+// A panic over one cow would stop the others' notes.
+must only panic explicitly
+
 // Sends the barn notes in FOLDER to the herd register, updates the reminders on the chore server,
 // and prints today's jobs. Set REGISTER_URL, REGISTER_TOKEN, CHORES_URL and CHORES_TOKEN first.
 data Options { folder: cli.File }

@@ -20,6 +20,16 @@ pub PastTheCalendar is Shown {
 }
 
 pub fn wanted(history: [Event], intervals: Farm) -> List<Reminder> {
+  // Each reminder is due one of the farm's intervals after its event.
+  claim if succeeds {
+    every reminder in result { follows_interval(reminder, intervals) }
+  }
+
+  // None comes from a breeding that a newer one has replaced.
+  claim if succeeds {
+    every reminder in result { not is_superseded(reminder.source, history) }
+  }
+
   var found = List<Reminder>()
   for interval in intervals.reminders {
     start = current(interval.after, history, intervals.limits) else continue
@@ -31,6 +41,20 @@ pub fn wanted(history: [Event], intervals: Farm) -> List<Reminder> {
   }
 
   found
+}
+
+spec fn follows_interval(reminder: Reminder, intervals: Farm) -> Bool {
+  any interval in intervals.reminders {
+    interval.job == reminder.job
+      and interval.after == reminder.source.after
+      and reminder.due.day_number() == reminder.source.date.day_number() + interval.days
+  }
+}
+
+pub spec fn is_superseded(source: Source, history: [Event]) -> Bool {
+  source.after is :breeding and any event in history {
+    event.what is :bred(_) and event.date.day_number() > source.date.day_number()
+  }
 }
 
 pub fn is_trigger(event: Event, trigger: Trigger) -> Bool {

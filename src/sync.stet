@@ -53,6 +53,8 @@ pub fn Sync.herd(self, notebook: Notebook, edit failures: List<Text>) -> List<Co
 
 // This can't fail, so one cow's trouble never cancels the others' tasks.
 fn Sync.cow(self, cow: Str, notes: [Note], reachable: Reachable) -> CowOutcome {
+  claim succeeds
+
   var outcome = CowOutcome { cow }
   if reachable.register {
     @update_register(cow, notes, edit outcome.questions) catch e {
@@ -121,8 +123,7 @@ fn Sync.refresh_chores(self, reachable: Reachable, edit outcome: CowOutcome) {
 
     history = register.replay(@register.entries(cow)).standing
     outcome.pen = reminders.current_pen(history)
-    wanted = reminders.wanted(history, @farm) catch e { fail error.other("{e}") }
-    changes = chores.plan(outcome.chores, wanted, history, @farm.limits)
+    changes = chores.rebuild(outcome.chores, history, @farm) catch e { fail error.other("{e}") }
     if changes.is_empty() { return }
     @chore_server.apply(cow, outcome.pen, outcome.chores, changes)
   }
