@@ -94,6 +94,18 @@ test "a contradiction is asked about until someone corrects it" {
   })
 }
 
+test "a date that's edited after it was sent is asked about" {
+  with_barn(ann: "2027-02-20 214 calved", () => {
+    expect barn().exit_code == 0
+    write_file("notes/ann.txt", "2027-02-21 214 calved")
+    expect barn().stdout.contains("(ann.txt:1) seems to replace calved on 2027-02-20 (register).")
+
+    write_file("notes/ann.txt", "2027-02-21 214 calved\nwrong 2027-02-20 214 calved")
+    expect barn().exit_code == 0
+    expect chores_of("214", :open)[0] == "2027-02-24 fresh cow check"
+  })
+}
+
 test "a file that goes missing withdraws nothing" {
   with_barn(ann: "2027-02-20 214 calved", ben: "2027-02-20 214 moved fresh", () => {
     expect barn().exit_code == 0

@@ -33,7 +33,10 @@ pub fn replay(entries: [Entry]) -> Registered {
   var registered = Registered {}
   for entry in entries {
     match entry.action {
-      :record => registered.standing.push_unique(entry.event)
+      :record => {
+        registered.standing.push_unique(entry.event)
+        for author in entry.noted_by { registered.authors.push((entry.event, author)) }
+      }
       :withdraw => {
         registered.standing.retain(event => event != entry.event)
         registered.withdrawn.push_unique(entry.event)

@@ -78,6 +78,8 @@ fn wording(question: Question, notes: [Note]) -> Text {
       "{cite(event, notes)} was withdrawn earlier. Should it be marked wrong, or restore?"
     :wrong_and_restored(event) =>
       "{cite(event, notes)} is marked both wrong and restore. Which mark should go?"
+    :date_edited(sent, noted) =>
+      "{cite(noted, notes)} seems to replace {cite(sent, notes)}. Should that be marked wrong?"
     :bred_while_pregnant(event) =>
       "{cite(event, notes)} after she was checked pregnant. Is it wrong, or was she open that day?"
   }

@@ -6,7 +6,11 @@ import ./notes { Mark, Note }
 import ./sequences { breeding_while_pregnant, clash, lacks_breeding }
 
 // What the register has for a cow. An event that was withdrawn and then restored is in both lists.
-pub data Registered { standing: List<Event> = [], withdrawn: List<Event> = [] }
+pub data Registered {
+  standing: List<Event> = [],
+  withdrawn: List<Event> = [],
+  authors: List<(Event, Text)> = [],
+}
 
 pub type Question =
   | in_future(Event)
@@ -15,6 +19,7 @@ pub type Question =
   | was_withdrawn(Event)
   | wrong_and_restored(Event)
   | bred_while_pregnant(Event)
+  | date_edited(sent: Event, noted: Event)
 
 pub data Review { to_withdraw: List<Event>, to_record: List<Event>, questions: List<Question> }
 
@@ -55,6 +60,7 @@ pub fn review(registered: Registered, notes: [Note], limits: Limits, today: Date
     without_unexplained(agreed, kept, limits, edit questions).sorted_by(event => event.order())
 
   questions.append(questions_about(kept + to_record, limits))
+  questions.append(edited_dates(registered, notes, limits))
   Review { to_withdraw, to_record, questions }
 }
 
@@ -225,5 +231,25 @@ fn questions_about(history: [Event], limits: Limits) -> List<Question> {
   }
 
   if breeding_while_pregnant(history) is some(event) { questions.push(:bred_while_pregnant(event)) }
+  questions
+}
+
+// Changing the date in a line that was already sent withdraws nothing, and may even pass for a
+// second report of the event. So ask, or its author would think that the correction had been made.
+fn edited_dates(registered: Registered, notes: [Note], limits: Limits) -> List<Question> {
+  var questions = List<Question>()
+  for (sent, author) in registered.authors {
+    if not registered.standing.has(sent) or notes.any(note => note.event == sent) { continue }
+
+    edited = notes.first_where(note => {
+      note.event.what == sent.what
+        and sent.days_until(note.event).abs() <= limits.date_correction
+        and note.author() == author
+        and not is_marked(notes, note.event, :wrong)
+    }) else continue
+
+    questions.push_unique(:date_edited(sent, edited.event))
+  }
+
   questions
 }
